@@ -1,0 +1,49 @@
+// Short ways for the tests to write records.
+import ./records { Batch, Discard, ProductRecords, Sale, Units }
+
+// Counts from midnight UTC on Monday 2027-01-04.
+pub fn at(offset: Duration) -> Moment { Moment.from_seconds(1_799_020_800) + offset }
+
+expect "{at(90m)}" == "2027-01-04T01:30:00.000Z"
+
+// The batch's slot has the same name as the batch.
+pub fn batch(id: Str, units: Units, arrives: Duration, expires: Duration) -> Batch {
+  Batch { id, product: "rice", slot: id, units, delivered_at: at(arrives), expires_at: at(expires) }
+}
+
+pub fn sale(units: Units, offset: Duration) -> Sale {
+  Sale { product: "rice", units, at: at(offset) }
+}
+
+pub fn discard(id: Str, units: Units, offset: Duration) -> Discard {
+  Discard { product: "rice", batch: id, units, at: at(offset) }
+}
+
+// Generated records use few times and few units, so that they often tie and run out.
+pub type HalfHours = Int where 0 <= it < 12
+pub type Few = Int where 0 <= it <= 4
+
+pub type Event =
+  | opens(Few, HalfHours)
+  | delivers(Few, HalfHours, HalfHours)
+  | sells(Few, HalfHours)
+  | discards(Few, HalfHours, Few)
+  | counts(Few)
+
+pub fn records_of(events: [Event]) -> ProductRecords {
+  var made = ProductRecords {}
+  for event in events {
+    id = "{made.opening.size + made.deliveries.size}"
+    match event {
+      :opens(units, expires) => made.opening.push(batch(id, units, -1h, 30m * expires))
+      :delivers(units, arrives, keeps) => {
+        made.deliveries.push(batch(id, units, 30m * arrives, 30m * (arrives + keeps + 1)))
+      }
+      :sells(units, when) => made.sales.push(sale(units, 30m * when))
+      :discards(units, when, which) => made.discards.push(discard("{which}", units, 30m * when))
+      :counts(units) => made.counted = units
+    }
+  }
+
+  made
+}
