@@ -25,5 +25,6 @@ pub data ProductRecords {
   deliveries: List<Batch> = [],
   sales: List<Sale> = [],
   discards: List<Discard> = [],
+  withdrawals: List<Moment> = [],
   counted: Units? = none,
 }

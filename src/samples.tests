@@ -1,10 +1,19 @@
 // Short ways for the tests to write records.
+import time
+import zone
+import ./calendar { Period }
 import ./records { Batch, Discard, ProductRecords, Sale, Units }
 
 // Counts from midnight UTC on Monday 2027-01-04.
 pub fn at(offset: Duration) -> Moment { Moment.from_seconds(1_799_020_800) + offset }
 
 expect "{at(90m)}" == "2027-01-04T01:30:00.000Z"
+
+// A period in UTC that begins on that Monday.
+pub fn days(count: Int) -> Period {
+  Period.of(zone.Zone.new_utc(), time.date(at(0h)), time.date(at(24h * (count - 1))))
+    else panic("the period has an end")
+}
 
 // The batch's slot has the same name as the batch.
 pub fn batch(id: Str, units: Units, arrives: Duration, expires: Duration) -> Batch {
