@@ -34,3 +34,5 @@ pub fn Period.hour_marks(self) -> List<Moment> {
     marks.push(mark)
   }
 }
+
+pub fn Period.format(self, pattern: Str, moment: Moment) -> Text { @zone.format(pattern, moment) }

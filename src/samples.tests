@@ -1,7 +1,10 @@
 // Short ways for the tests to write records.
 import time
 import zone
+import ./analysis
 import ./calendar { Period }
+import ./report
+import ./uploads
 import ./records { Batch, Discard, ProductRecords, Sale, Units }
 
 // Counts from midnight UTC on Monday 2027-01-04.
@@ -55,4 +58,31 @@ pub fn records_of(events: [Event]) -> ProductRecords {
   }
 
   made
+}
+
+// One day of a store that has a little of everything, and of two that were left out.
+pub fn sample_report() -> report.Report {
+  rice = ProductRecords {
+    opening: [batch("night", 2, -2h, 9h)],
+    deliveries: [batch("noon", 5, 12h, 20h)],
+    sales: [sale(2, 1.5h), sale(3, 13.5h)],
+    discards: [discard("noon", 1, 21h)],
+    counted: 0,
+  }
+
+  soup = ProductRecords {
+    deliveries: [batch("night", 9, 0h, 22h)],
+    sales: [sale(1, 1.5h), sale(2, 3.5h), sale(1, 13.5h)],
+    discards: [discard("night", 5, 22h), discard("lost", 2, 22h)],
+  }
+
+  findings = analysis.analyze(Map.of_pairs([("soup", soup), ("rice", rice)]), days(1))
+  gaps: List<uploads.Gap> = [:register("1", none), :register("2", at(21h)), :stock_log(none)]
+  stores: List<report.StoreReport> = [
+    report.StoreReport { store: "quay", outcome: :reported(findings) },
+    report.StoreReport { store: "hill", outcome: :incomplete(days(1), gaps) },
+    report.StoreReport { store: "mall", outcome: :invalid("batch a\nb is listed twice") },
+  ]
+
+  report.Report { first_day: time.date(at(0h)), last_day: time.date(at(0h)), stores }
 }
