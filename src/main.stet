@@ -1,4 +1,4 @@
-// missed-sales --from DATE --to DATE [--store ID]...
+// missed-sales --from DATE --to DATE [--store ID]... [--wait TIME]
 //
 // SALES_URL and STOCK_URL say where the two servers are, and SALES_TOKEN and STOCK_TOKEN are their
 // tokens.
@@ -17,11 +17,14 @@ data Options {
   first_day: time.Date,  // the first day, such as 2027-01-04, on each store's own clock
   last_day: time.Date,   // the last day, which is included
   stores: List<Text>,    // report on this store, and not on all of them
+  wait: Wait = 10m,      // how long to wait for incomplete uploads
 } where first_day <= last_day, "--from is after --to"
 
 Options is cli.Cli {
   first_day as "--from DATE", last_day as "--to DATE", stores as "--store ID"
 }
+
+type Wait = Duration where it >= 0s, "can't be negative"
 
 table Exit      | code: u8 {
   all_reported  | 0
@@ -49,7 +52,7 @@ fn run(options: Options) -> Exit {
   listed = chain.stores() catch e { fail Failure { exit: :no_store_list, message: e.message } }
   stores = choose(listed, options.stores)
 
-  found = survey.run(chain, stores, options.first_day, options.last_day)
+  found = survey.run(chain, stores, options.first_day, options.last_day, options.wait)
   io.write_stdout(text_report.write(found)) catch e {
     fail Failure { exit: :output_lost, message: "the report is incomplete: {e}" }
   }

@@ -1,9 +1,10 @@
 // These tests run the real main against two fake servers, on a simulated network and clock. Each
 // test begins on 2027-03-01 at 09:00 UTC.
 import json
+import tasks
 import server/scenarios {
   Behavior, CommandResult, FakeResponse, PeerRequest, Peers, peer_address, run_command, set_peer,
-  set_peer_behavior, start_command,
+  set_peer_behavior, start_command, wait,
 }
 import ./samples { at, batch, discard, sale }
 import ./uploads { Count, Register, SalesLog, StockLog }
@@ -14,7 +15,11 @@ with scenarios
 
 // Both stores have the same two days. Register 2 of the store "hill" uploads at `hill_uploads_at`,
 // and until then the sales server doesn't mention it.
-shared type Chain { hill_uploads_at: Moment = Moment.epoch(), sales_calls: List<Text> = [] }
+shared type Chain {
+  hill_uploads_at: Moment = Moment.epoch(),
+  expected_start: Moment = at(0h),
+  sales_calls: List<Text> = [],
+}
 
 const store_list: Str = `
   {"stores": [
@@ -56,7 +61,8 @@ Chain is Peers {
 
     [_, "stores", store, log] = request.route else return FakeResponse { status: 404 }
     expect log == request.peer
-    expect request.query["from"] == "{at(0h)}" and request.query["to"] == "{at(48h)}"
+    expect request.query["from"] == "{@expected_start}"
+    expect request.query["to"] == "{@expected_start + 48h}"
     if log == "stock" { return FakeResponse { body: json.encode(stock_log()) } }
 
     @sales_calls.push(store)
@@ -123,6 +129,81 @@ test "a store with a silent register has no figures, and the others do" {
   })
 }
 
+test "a late store is waited for, and only it is asked again" {
+  with_servers(() => {
+    began = Clock.now()
+    Peers.hill_uploads_at = began + 100s
+    done = run_command(two_days)
+    expect done.exit_code == 0 and done.stdout.contains(figures_of("hill"))
+    expect done.stderr == "missed-sales: stores still to wait for: 1\n"
+    expect Peers.sales_calls.count(store => store == "quay") == 1
+    expect 100s <= Clock.now() - began <= 135s
+  })
+}
+
+test "the wait ends on time, with one last look" {
+  (upload_delay, exit_code) = each((44s, 0), (50s, 1))
+  with_servers(() => {
+    began = Clock.now()
+    Peers.hill_uploads_at = began + upload_delay
+    expect run_command("{two_days} --wait 45s").exit_code == exit_code
+    expect 45s <= Clock.now() - began <= 48s
+  })
+}
+
+test "there's no wait if it's turned off, or can't help" {
+  (option, status) = each(("--wait 0s", 503), ("", 403))
+  with_servers(() => {
+    set_peer_behavior("stock", Behavior { response: :status(status) })
+    began = Clock.now()
+    expect run_command("{two_days} {option}").stdout.contains("{status}")
+      and Clock.now() - began < 10s
+  })
+}
+
+test "a day that won't be over in time isn't waited for, whatever the registers say" {
+  with_servers(() => {
+    ahead = `{"uploaded_through":"2030-01-01T00:00:00Z","opening":[],"deliveries":[],"discards":[]}`
+    set_peer_behavior("stock", Behavior { body: ahead })
+    register = `{"id":"1","uploaded_through":"2030-01-01T00:00:00Z","sales":[]}`
+    sales = "\{\"registers\":[{register},{register.replace(`"1"`, `"2"`)}]\}"
+    set_peer_behavior("sales", Behavior { path: "/stores/quay", body: sales })
+    began = Clock.now()
+    Peers.expected_start = began.round_down(24h) - 24h
+    done = run_command("--from 2027-02-28 --to 2027-03-01 --store quay")
+    expect done.stdout.contains("the last day isn't over yet") and Clock.now() - began < 10s
+  })
+}
+
+test "a server that's down for a while is waited for" {
+  with_servers(() => {
+    set_peer("stock", :down)
+    (done, _) = tasks.all(
+      () => run_command(two_days),
+      () => {
+        wait(3m)
+        set_peer("stock", :ok)
+      },
+    )
+    expect done.exit_code == 0 and done.stdout.contains(figures_of("quay"))
+  })
+}
+
+test "whatever fails, a store has its true figures or none" {
+  with_servers(() => {
+    Peers.hill_uploads_at = Clock.now() + 20s
+    done = simulate(() => run_command("{two_days} --wait 1m"))
+    for store in ["quay", "hill"] {
+      has_figures = done.stdout.contains(figures_of(store))
+      expect done.stdout.contains("== Store {store}") == has_figures
+      if done.exit_code == 0 { expect has_figures }
+      if done.exit_code == 1 {
+        expect has_figures != done.stdout.contains("{store} is left out")
+      }
+    }
+  })
+}
+
 test "a failed call or an unreadable reply leaves its store out" {
   (server, path) = each(("sales", "/stores/hill/sales"), ("stock", "/stores/hill/stock"))
   behavior = each(
@@ -167,6 +248,7 @@ test "a wrong option or a missing setting exits with 2" {
     for (arguments, message) in [
       ("--from 2027-01-05 --to 2027-01-04", "--from is after --to"),
       ("--from 2027-02-30 --to 2027-03-04", "--from"),
+      ("{two_days} --wait=-1s", "--wait"),
       (two_days, "SALES_URL"),
     ] {
       done = run_command(arguments)
