@@ -53,7 +53,7 @@ fn run(options: Options) -> Exit {
   stores = choose(listed, options.stores)
 
   found = survey.run(chain, stores, options.first_day, options.last_day, options.wait)
-  io.write_stdout(text_report.write(found)) catch e {
+  text_report.write(found, piece => io.write_stdout(piece)) catch e {
     fail Failure { exit: :output_lost, message: "the report is incomplete: {e}" }
   }
 

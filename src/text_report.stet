@@ -133,22 +133,29 @@ fn balance_table(findings: Findings) -> Text {
 }
 
 // Stores that were left out come first, where they can't be overlooked.
-pub fn write(run: Report) -> Text {
-  var text = "{run.first_day} to {run.last_day}: "
-    + "{run.reported_count()} of {run.stores.size.with_noun("store", "stores")} reported\n"
+fn summary(run: Report) -> Text {
+  var text = "{run.first_day} to {run.last_day}: {run.reported_count().with_commas()} of "
+    + "{run.stores.size.with_noun("store", "stores")} reported\n"
   for each in run.stores {
     problem = each.outcome.problem() else continue
     text += "{printf.replace_control_chars("Store {each.store} is left out: {problem}")}\n"
   }
 
+  text
+}
+
+// Passes the text on a store at a time, since a whole chain's can be hundreds of megabytes.
+pub fn write<E>(run: Report, add: fn(Str) fails E) {
+  add(summary(run))
   for each in run.stores {
     :reported(findings) = each.outcome else continue
-    text += "\n== Store {printf.replace_control_chars(each.store)} ==\n"
-    text += demand_table(findings)
-    text += slot_table(findings)
-    text += sellout_table(findings)
-    text += balance_table(findings)
+    heading = "\n== Store {printf.replace_control_chars(each.store)} ==\n"
+    add(
+      heading
+        + demand_table(findings)
+        + slot_table(findings)
+        + sellout_table(findings)
+        + balance_table(findings)
+    )
   }
-
-  text
 }

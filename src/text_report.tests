@@ -4,7 +4,9 @@ import ./samples { sample_report }
 // half of the hour from 01:00 is 1.5, and the hour from 03:00 is 6. Nothing was stocked after
 // 22:00.
 test "the whole report" {
-  expect write(sample_report()) == """
+  var text = ""
+  write(sample_report(), piece => text.add(piece))
+  expect text == """
     2027-01-04 to 2027-01-04: 1 of 3 stores reported
     Store hill is left out: register 1 hasn't uploaded; register 2 has only uploaded up to 2027-01-04 21:00; the stock log hasn't uploaded
     Store mall is left out: batch a\u{fffd}b is listed twice
